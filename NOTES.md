@@ -1,0 +1,16 @@
+# Notes
+
+## Open questions about the spec
+1. **Is a penalty owed on the dot?** "Falls at exactly six hours" is taken to mean yes, and each further half hour is taken to start on its dot too. So 5:59 without a meal earns none, 6:00 to 6:29 earns one, and 6:30 earns two. Many contracts pay only once the minute has passed. If this one does, a meal called at exactly six hours is overpaid here.
+2. **Do the amounts start over after a meal?** They escalate "until they eat", so yes: a second late meal is priced from the first step again.
+3. **What if the rate-book file is edited or removed while the server runs?** Reading it again after a crash would change the answers, which the spec forbids. So the server reads the file once, and the C module loads, and reloads, those same bytes. New rates need a restart.
+4. **What does a period past the last listed step cost?** The same as the last step.
+
+## Rules that must always hold
+1. My first penalty falls exactly six hours after my call, or after the end of my last real meal, and I get one more for each further half hour started.
+2. A break shorter than the rate book's minimum never resets my clock.
+3. My total is exactly the sum of my classification's amounts for the periods that I reached, and the day's total is exactly the sum of everyone's.
+4. The amounts are never negative, and never go down from one period to the next.
+5. Wrapping later never lowers my total.
+6. A crash of the C module changes nobody's answer.
+7. A report is priced whole or refused whole, and nothing that one coordinator sends changes another's answer.
