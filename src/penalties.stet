@@ -26,6 +26,14 @@ pub data Penalty { at: Minute, cents: Cents }
 
 // Returns the penalties for going without a real meal from `since` to `until`.
 fn for_stretch(since: Minute, until: Minute, steps: Steps) -> List<Penalty> {
+  claim result.size == periods_reached(until - since)
+  claim every period, penalty in result {
+    penalty.at == since + 360 + 30 * period and penalty.cents == amount_for(period, steps)
+  }
+
+  claim every period in 1..result.size { result[period - 1].cents <= result[period].cents }
+  claim result.sum(penalty => penalty.cents) == cost_of(periods_reached(until - since), steps)
+
   first = since + minutes_allowed
   periods = if until < first { 0 } else { (until - first) / period_minutes + 1 }
   List.filled_by(periods, period => Penalty {
@@ -36,8 +44,31 @@ fn for_stretch(since: Minute, until: Minute, steps: Steps) -> List<Penalty> {
 
 // Returns the shift's penalties, in the order that they fell.
 pub fn for_shift(shift: Shift, rates: Rates) -> List<Penalty> {
+  claim result.sum(penalty => penalty.cents) == owed(shift.call, shift.meals, shift.wrap, rates)
+
+  // Nobody is paid for time off the clock, or within six hours of a real meal.
+  claim every penalty in result { shift.call + 360 <= penalty.at <= shift.wrap }
+  claim every penalty in result { is_clear_of_meals(penalty, shift, rates) }
+
+  // No penalty is paid twice.
+  claim every i in 1..result.size { result[i - 1].at + 30 <= result[i].at }
+
+  proof meals_are_apart(shift, shift.meals.size)
   var earned = List<Penalty>(), since = shift.call
-  for meal in shift.meals {
+  for done, meal in shift.meals {
+    invariant earned.sum(penalty => penalty.cents)
+        + owed(since, shift.meals[done..], shift.wrap, rates)
+      == owed(shift.call, shift.meals, shift.wrap, rates)
+
+    invariant every penalty in earned { penalty.at <= since }
+    invariant every i in 0..done {
+      if is_real(shift.meals[i], rates) { shift.meals[i].end <= since }
+    }
+
+    invariant every i in done..shift.meals.size { since <= shift.meals[i].start }
+    invariant every penalty in earned { is_clear_of_meals(penalty, shift, rates) }
+    invariant every i in 1..earned.size { earned[i - 1].at + 30 <= earned[i].at }
+
     if meal.end - meal.start >= rates.minimum_meal {
       earned.append(for_stretch(since, meal.start, rates.steps))
       since = meal.end
@@ -48,3 +79,99 @@ pub fn for_shift(shift: Shift, rates: Rates) -> List<Penalty> {
 }
 
 pub fn total(earned: [Penalty]) -> Int { earned.sum(penalty => penalty.cents) }
+
+// The rest of this file is the rule as the spec words it, and what follows from it. It shares no
+// constant or helper with the code above, so that one slip can't change both.
+
+spec fn is_real(meal: Meal, rates: Rates) -> Bool { meal.end - meal.start >= rates.minimum_meal }
+
+spec fn is_clear_of_meals(penalty: Penalty, shift: Shift, rates: Rates) -> Bool {
+  every meal in shift.meals {
+    if is_real(meal, rates) { penalty.at <= meal.start or meal.end + 360 <= penalty.at }
+  }
+}
+
+spec fn periods_reached(minutes_unfed: Int) -> Int {
+  claim result >= 0
+
+  if minutes_unfed < 360 { 0 } else { 1 + (minutes_unfed - 360) / 30 }
+}
+
+// Periods count from 0.
+spec fn amount_for(period: Int, steps: Steps) -> Int {
+  if 0 <= period < steps.size { steps[period] } else { steps[steps.size - 1] }
+}
+
+spec fn cost_of(periods: Int, steps: Steps) -> Int {
+  claim result >= 0
+
+  if periods <= 0 { 0 } else { cost_of(periods - 1, steps) + amount_for(periods - 1, steps) }
+}
+
+// What's owed to someone whose clock started at `since`, with these breaks still to come.
+pub spec fn owed(since: Int, meals: [Meal], wrap: Int, rates: Rates) -> Int {
+  meal = meals.first() else return cost_of(periods_reached(wrap - since), rates.steps)
+  if not is_real(meal, rates) { return owed(since, meals[1..], wrap, rates) }
+  cost_of(periods_reached(meal.start - since), rates.steps)
+    + owed(meal.end, meals[1..], wrap, rates)
+}
+
+pub proof fn a_later_wrap_never_lowers_a_total(early: Shift, late: Shift, rates: Rates) {
+  require early.call == late.call and early.meals == late.meals and early.wrap <= late.wrap
+
+  claim total(for_shift(early, rates)) <= total(for_shift(late, rates))
+
+  owed_grows(early.call, early.meals, early.wrap, late.wrap, rates)
+}
+
+proof fn owed_grows(since: Int, meals: [Meal], early: Int, late: Int, rates: Rates) {
+  require early <= late
+
+  claim owed(since, meals, early, rates) <= owed(since, meals, late, rates)
+
+  if meals.first() is some(meal) {
+    owed_grows(if is_real(meal, rates) { meal.end } else { since }, meals[1..], early, late, rates)
+  } else {
+    cost_grows(periods_reached(early - since), periods_reached(late - since), rates.steps)
+  }
+}
+
+proof fn cost_grows(fewer: Int, more: Int, steps: Steps) {
+  require fewer <= more
+
+  claim cost_of(fewer, steps) <= cost_of(more, steps)
+  decreases more - fewer
+
+  if fewer < more { cost_grows(fewer, more - 1, steps) }
+}
+
+pub proof fn a_short_break_changes_no_total(taken: Shift, skipped: Shift, at: Size, rates: Rates) {
+  require at < taken.meals.size and not is_real(taken.meals[at], rates)
+  require skipped.call == taken.call and skipped.wrap == taken.wrap
+  require skipped.meals == taken.meals[..at] + taken.meals[at + 1..]
+
+  claim total(for_shift(taken, rates)) == total(for_shift(skipped, rates))
+
+  owed_ignores(taken.call, taken.meals, at, taken.wrap, rates)
+}
+
+proof fn owed_ignores(since: Int, meals: [Meal], at: Int, wrap: Int, rates: Rates) {
+  require 0 <= at < meals.size and not is_real(meals[at], rates)
+
+  claim owed(since, meals, wrap, rates) == owed(since, meals[..at] + meals[at + 1..], wrap, rates)
+
+  if at > 0 {
+    next = if is_real(meals[0], rates) { meals[0].end } else { since }
+    owed_ignores(next, meals[1..], at - 1, wrap, rates)
+  }
+}
+
+proof fn meals_are_apart(shift: Shift, count: Int) {
+  require 0 <= count <= shift.meals.size
+
+  claim every later in 0..count {
+    every earlier in 0..later { shift.meals[earlier].end <= shift.meals[later].start }
+  }
+
+  if count > 0 { meals_are_apart(shift, count - 1) }
+}
