@@ -1,0 +1,67 @@
+// These tests call the real C module, in its sandbox.
+
+const two_classes = """
+  # Cents for each half hour.
+  minimum_meal 30
+
+  class grip: 750 1000 1250
+  class camera operator: 850 850
+  """
+
+test "each classification has its own steps" {
+  book = RateBook.load(two_classes)
+  expect book.quote("grip") == Quote { minimum_meal: 30, cents: [750, 1000, 1250] }
+  expect book.quote("camera operator") == Quote { minimum_meal: 30, cents: [850, 850] }
+  expect book.quote(each("", "gri", "grips", "Grip", "grip\0", "%s%n")) is none
+}
+
+test "a book may come from Windows, with tabs and the extreme amounts" {
+  book = RateBook.load("\u{feff}class\tgrip :0\t100000000\r\n minimum_meal 1440 \r\n")
+  expect book.quote("grip") == Quote { minimum_meal: 1440, cents: [0, 100_000_000] }
+}
+
+fn refusal_of(contents: Str) -> Text {
+  _ = RateBook.load(contents) catch e { return e.message }
+  "it loaded"
+}
+
+test "a bad book is refused with the line and the reason" {
+  expect refusal_of("") == "there is no minimum_meal"
+  expect refusal_of("minimum_meal 30") == "there is no class"
+  expect refusal_of("\ngrip: 1") == "line 2: expected minimum_meal or class"
+  expect refusal_of("minimum_meal {each("", "0", "1441", "30 45", "-1")}")
+    == "line 1: minimum_meal has to be from 1 to 1440 minutes"
+  expect refusal_of("minimum_meal 1\nminimum_meal 1") == "line 2: minimum_meal is given twice"
+  expect refusal_of("class : 1") == "line 1: a class needs a name"
+  expect refusal_of("class grip, key: 1") == "line 1: a class's name can't have a comma"
+  expect refusal_of("class a: 1\nclass a: 2") == "line 2: this class is given twice"
+  expect refusal_of(each("class a:", "class a 1"))
+    == "line 1: expected a name, a colon and at least one step"
+  expect refusal_of("class a: {each("-1", "7.50", "1,000", "100000001", "9".repeat(30))}")
+    == "line 1: a step has to be whole cents, from 0 to 100000000"
+  expect refusal_of("class a: 1 3 2") == "line 1: a step is less than the one before it"
+}
+
+test "any steps are quoted as written, or refused if they go down" (first: u16, rest: List<u16>) {
+  cents = [Int(first)] + rest.map(step => Int(step))
+  contents = "minimum_meal 45\nclass a:{cents.map(step => "{step}").join(" ")}"
+  if cents.is_sorted() {
+    expect RateBook.load(contents).quote("a") == Quote { minimum_meal: 45, cents }
+  } else {
+    expect refusal_of(contents) == "line 2: a step is less than the one before it"
+  }
+}
+
+test "a damaged book never crashes the module" (
+  at: u8,
+  removed: u8,
+  inserted: List<u8>,
+  name: Text,
+) {
+  whole = two_classes.bytes
+  from = Int(at) % whole.size
+  to = min(from + Int(removed) % 8, whole.size)
+  book = RateBook.load(concat([whole[..from], inserted, whole[to..]])) catch _ { return }
+  _ = book.quote("grip")
+  _ = book.quote(name)
+}
