@@ -1,7 +1,12 @@
 // The union's rate book, which the older C module in legacy/ holds. rate_book.c is the glue.
 
 import glue
-import ./penalties
+import reopen
+import tasks
+import ./penalties { Cents, Rates }
+
+// A module that fails this many times in a row on one question is broken, and not unlucky.
+const max_attempts = 10
 
 pub foreign type RateBook
 
@@ -18,4 +23,28 @@ pub port RateBooks {
         and every cents in quote.cents { 0 <= cents <= penalties.max_cents }
         and every i in 1..quote.cents.size { quote.cents[i - 1] <= quote.cents[i] }
     }
+}
+
+pub data ModuleIsDown {}
+
+// Loads a rate book that's loaded again whenever the C module crashes. The reload gets these same
+// bytes, so a file that has been edited or removed since can't change an answer.
+pub fn open(file_contents: [u8]) -> RateBook {
+  reopen.after_crash(() => RateBook.load(file_contents))
+}
+
+// Returns none if the book has no such classification.
+pub fn rates_for(book: RateBook, classification: Str) -> Rates? {
+  for _ in 0..max_attempts {
+    // A crash, or a quote that breaks its guarded claims, is a panic, which ends just this task.
+    answer = tasks.isolated(() => book.quote(classification)) catch stop {
+      Log.line("the C module gave no usable quote: {stop}")
+      continue
+    }
+
+    quote = try answer
+    return Rates { minimum_meal: quote.minimum_meal, steps: quote.cents.map(cents => Cents(cents)) }
+  }
+
+  fail ModuleIsDown {}
 }

@@ -1,4 +1,5 @@
 // These tests call the real C module, in its sandbox.
+import sim
 
 const two_classes = """
   # Cents for each half hour.
@@ -64,4 +65,38 @@ test "a damaged book never crashes the module" (
   book = RateBook.load(concat([whole[..from], inserted, whole[to..]])) catch _ { return }
   _ = book.quote("grip")
   _ = book.quote(name)
+}
+
+const grip: Rates = Rates { minimum_meal: 30, steps: [750, 1000, 1250] }
+
+test "rates are the module's quote" {
+  book = open(two_classes)
+  expect rates_for(book, "grip") == grip
+  expect rates_for(book, "gaffer") is none
+}
+
+test "a quote that breaks the rules is never used, and the module is asked again" {
+  book = open(two_classes)
+  sim.allow_panics(1)
+  RateBooks.quote.answer_next(
+    each(
+      Quote { minimum_meal: 30, cents: [] },
+      Quote { minimum_meal: 30, cents: [-1, 5] },
+      Quote { minimum_meal: 30, cents: [5, 7, 6] },
+      Quote { minimum_meal: 30, cents: [100_000_001] },
+      Quote { minimum_meal: 0, cents: [5] },
+    )
+  )
+  expect rates_for(book, "grip") == grip
+}
+
+test "a module that keeps failing is given up on, until the next question" {
+  book = open(two_classes)
+  sim.allow_panics(10)
+  for _ in 0..10 {
+    RateBooks.quote.answer_next(Quote { minimum_meal: 30, cents: [2, 1] })
+  }
+
+  expect rates_for(book, "grip") fails ModuleIsDown {}
+  expect rates_for(book, "grip") == grip
 }
