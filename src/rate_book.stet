@@ -43,6 +43,8 @@ pub fn rates_for(book: RateBook, classification: Str) -> Rates? {
     }
 
     quote = try answer
+
+    // allow(slow-guard): a ladder has a handful of steps, and the guarded claims have passed them.
     return Rates { minimum_meal: quote.minimum_meal, steps: quote.cents.map(cents => Cents(cents)) }
   }
 
