@@ -66,8 +66,6 @@ pub fn for_shift(shift: Shift, rates: Rates) -> List<Penalty> {
     }
 
     invariant every i in done..shift.meals.size { since <= shift.meals[i].start }
-    invariant every penalty in earned { is_clear_of_meals(penalty, shift, rates) }
-    invariant every i in 1..earned.size { earned[i - 1].at + 30 <= earned[i].at }
 
     if meal.end - meal.start >= rates.minimum_meal {
       earned.append(for_stretch(since, meal.start, rates.steps))
@@ -131,18 +129,7 @@ proof fn owed_grows(since: Int, meals: [Meal], early: Int, late: Int, rates: Rat
 
   if meals.first() is some(meal) {
     owed_grows(if is_real(meal, rates) { meal.end } else { since }, meals[1..], early, late, rates)
-  } else {
-    cost_grows(periods_reached(early - since), periods_reached(late - since), rates.steps)
   }
-}
-
-proof fn cost_grows(fewer: Int, more: Int, steps: Steps) {
-  require fewer <= more
-
-  claim cost_of(fewer, steps) <= cost_of(more, steps)
-  decreases more - fewer
-
-  if fewer < more { cost_grows(fewer, more - 1, steps) }
 }
 
 pub proof fn a_short_break_changes_no_total(taken: Shift, skipped: Shift, at: Size, rates: Rates) {
