@@ -38,7 +38,7 @@ Amounts are in cents, up to 100000000, and may not go down. The last one prices 
 ## How sure you can be
 **Proved,** for any shift once it has been read, and any rates that pass the check below:
 - A person's total is exactly the sum of the amounts for the periods reached, where the first falls at exactly six hours and one more with each half hour started.
-- Between one real meal and the next, the amounts never go down.
+- The amounts never go down from one half hour to the next.
 - A break shorter than the minimum changes nobody's total.
 - Moving a wrap later never lowers a total.
 - No penalty falls after wrap, in the first six hours, or after a real meal has begun and less than six hours after its end. No two are less than half an hour apart.

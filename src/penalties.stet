@@ -53,6 +53,11 @@ pub fn for_shift(shift: Shift, rates: Rates) -> List<Penalty> {
   // No penalty is paid twice.
   claim every i in 1..result.size { result[i - 1].at + 30 <= result[i].at }
 
+  // The amounts never go down while someone waits to eat.
+  claim every i in 1..result.size {
+    if result[i].at < result[i - 1].at + 360 { result[i - 1].cents <= result[i].cents }
+  }
+
   proof meals_are_apart(shift, shift.meals.size)
   var earned = List<Penalty>(), since = shift.call
   for done, meal in shift.meals {
