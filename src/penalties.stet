@@ -31,6 +31,7 @@ fn for_stretch(since: Minute, until: Minute, steps: Steps) -> List<Penalty> {
     penalty.at == since + 360 + 30 * period and penalty.cents == amount_for(period, steps)
   }
 
+  claim as_due(result) == due_in_stretch(since, until, steps)
   claim every period in 1..result.size { result[period - 1].cents <= result[period].cents }
   claim result.sum(penalty => penalty.cents) == cost_of(periods_reached(until - since), steps)
 
@@ -44,11 +45,12 @@ fn for_stretch(since: Minute, until: Minute, steps: Steps) -> List<Penalty> {
 
 // Returns the shift's penalties, in the order that they fell.
 pub fn for_shift(shift: Shift, rates: Rates) -> List<Penalty> {
+  claim as_due(result) == due(shift.call, shift.meals, shift.wrap, rates)
   claim result.sum(penalty => penalty.cents) == owed(shift.call, shift.meals, shift.wrap, rates)
 
   // Nobody is paid for time off the clock, or within six hours of a real meal.
   claim every penalty in result { shift.call + 360 <= penalty.at <= shift.wrap }
-  claim every penalty in result { is_clear_of_meals(penalty, shift, rates) }
+  claim every penalty in result { is_clear_of_meals(penalty.at, shift.meals, rates) }
 
   // No penalty is paid twice.
   claim every i in 1..result.size { result[i - 1].at + 30 <= result[i].at }
@@ -61,6 +63,9 @@ pub fn for_shift(shift: Shift, rates: Rates) -> List<Penalty> {
   proof meals_are_apart(shift, shift.meals.size)
   var earned = List<Penalty>(), since = shift.call
   for done, meal in shift.meals {
+    invariant as_due(earned) + due(since, shift.meals[done..], shift.wrap, rates)
+      == due(shift.call, shift.meals, shift.wrap, rates)
+
     invariant earned.sum(penalty => penalty.cents)
         + owed(since, shift.meals[done..], shift.wrap, rates)
       == owed(shift.call, shift.meals, shift.wrap, rates)
@@ -88,9 +93,9 @@ pub fn total(earned: [Penalty]) -> Int { earned.sum(penalty => penalty.cents) }
 
 spec fn is_real(meal: Meal, rates: Rates) -> Bool { meal.end - meal.start >= rates.minimum_meal }
 
-spec fn is_clear_of_meals(penalty: Penalty, shift: Shift, rates: Rates) -> Bool {
-  every meal in shift.meals {
-    if is_real(meal, rates) { penalty.at <= meal.start or meal.end + 360 <= penalty.at }
+spec fn is_clear_of_meals(time: Int, meals: [Meal], rates: Rates) -> Bool {
+  every meal in meals {
+    if is_real(meal, rates) { time <= meal.start or meal.end + 360 <= time }
   }
 }
 
@@ -119,10 +124,30 @@ pub spec fn owed(since: Int, meals: [Meal], wrap: Int, rates: Rates) -> Int {
     + owed(meal.end, meals[1..], wrap, rates)
 }
 
-pub proof fn a_later_wrap_never_lowers_a_total(early: Shift, late: Shift, rates: Rates) {
+// A penalty as the rule gives it, with no limit on its numbers.
+pub spec data Due { at: Int, cents: Int }
+
+pub spec fn as_due(earned: [Penalty]) -> [Due] {
+  earned.map(penalty => Due { at: penalty.at, cents: penalty.cents })
+}
+
+spec fn due_in_stretch(since: Int, until: Int, steps: Steps) -> [Due] {
+  range_list(0, periods_reached(until - since))
+    .map(period => Due { at: since + 360 + 30 * period, cents: amount_for(period, steps) })
+}
+
+// The penalties due to someone whose clock started at `since`, with these breaks still to come.
+pub spec fn due(since: Int, meals: [Meal], wrap: Int, rates: Rates) -> [Due] {
+  meal = meals.first() else return due_in_stretch(since, wrap, rates.steps)
+  if not is_real(meal, rates) { return due(since, meals[1..], wrap, rates) }
+  due_in_stretch(since, meal.start, rates.steps) + due(meal.end, meals[1..], wrap, rates)
+}
+
+pub proof fn a_later_wrap_takes_nothing_away(early: Shift, late: Shift, rates: Rates) {
   require early.call == late.call and early.meals == late.meals and early.wrap <= late.wrap
 
   claim total(for_shift(early, rates)) <= total(for_shift(late, rates))
+  claim as_due(for_shift(early, rates)).is_prefix_of(as_due(for_shift(late, rates)))
 
   owed_grows(early.call, early.meals, early.wrap, late.wrap, rates)
 }
@@ -131,18 +156,20 @@ proof fn owed_grows(since: Int, meals: [Meal], early: Int, late: Int, rates: Rat
   require early <= late
 
   claim owed(since, meals, early, rates) <= owed(since, meals, late, rates)
+  claim due(since, meals, early, rates).is_prefix_of(due(since, meals, late, rates))
 
   if meals.first() is some(meal) {
     owed_grows(if is_real(meal, rates) { meal.end } else { since }, meals[1..], early, late, rates)
   }
 }
 
-pub proof fn a_short_break_changes_no_total(taken: Shift, skipped: Shift, at: Size, rates: Rates) {
+pub proof fn a_short_break_changes_nothing(taken: Shift, skipped: Shift, at: Size, rates: Rates) {
   require at < taken.meals.size and not is_real(taken.meals[at], rates)
   require skipped.call == taken.call and skipped.wrap == taken.wrap
   require skipped.meals == taken.meals[..at] + taken.meals[at + 1..]
 
   claim total(for_shift(taken, rates)) == total(for_shift(skipped, rates))
+  claim as_due(for_shift(taken, rates)) == as_due(for_shift(skipped, rates))
 
   owed_ignores(taken.call, taken.meals, at, taken.wrap, rates)
 }
@@ -151,10 +178,33 @@ proof fn owed_ignores(since: Int, meals: [Meal], at: Int, wrap: Int, rates: Rate
   require 0 <= at < meals.size and not is_real(meals[at], rates)
 
   claim owed(since, meals, wrap, rates) == owed(since, meals[..at] + meals[at + 1..], wrap, rates)
+  claim due(since, meals, wrap, rates) == due(since, meals[..at] + meals[at + 1..], wrap, rates)
 
   if at > 0 {
     next = if is_real(meals[0], rates) { meals[0].end } else { since }
     owed_ignores(next, meals[1..], at - 1, wrap, rates)
+  }
+}
+
+// Whenever someone has worked six hours without a real meal, a penalty has fallen in the last half
+// hour.
+pub proof fn nobody_goes_hungry_unpaid(shift: Shift, rates: Rates, now: Minute) {
+  require shift.call + 360 <= now <= shift.wrap and is_clear_of_meals(now, shift.meals, rates)
+
+  claim any penalty in for_shift(shift, rates) { now - 30 < penalty.at <= now }
+
+  due_covers(shift.call, shift.meals, shift.wrap, rates, now)
+}
+
+proof fn due_covers(since: Int, meals: [Meal], wrap: Int, rates: Rates, now: Int) {
+  require since + 360 <= now <= wrap and is_clear_of_meals(now, meals, rates)
+
+  claim any penalty in due(since, meals, wrap, rates) { now - 30 < penalty.at <= now }
+
+  if meals.first() is some(meal) and (not is_real(meal, rates) or meal.start < now) {
+    due_covers(if is_real(meal, rates) { meal.end } else { since }, meals[1..], wrap, rates, now)
+  } else {
+    prove now - 30 < due(since, meals, wrap, rates)[(now - since - 360) / 30].at <= now
   }
 }
 
