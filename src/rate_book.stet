@@ -35,6 +35,13 @@ pub fn open(file_contents: [u8]) -> RateBook {
 
 // Returns none if the book has no such classification.
 pub fn rates_for(book: RateBook, classification: Str) -> Rates? {
+  claim before RateBooks.quote(_, asked) { asked == classification }
+
+  // The rates are the module's answer, unchanged.
+  claim if succeeds {
+    any RateBooks.quote(_, _) returned answer { is_quoted(result, answer) }
+  }
+
   for _ in 0..max_attempts {
     // A crash, or a quote that breaks its guarded claims, is a panic, which ends just this task.
     answer = tasks.isolated(() => book.quote(classification)) catch stop {
@@ -49,4 +56,12 @@ pub fn rates_for(book: RateBook, classification: Str) -> Rates? {
   }
 
   fail ModuleIsDown {}
+}
+
+spec fn is_quoted(found: Rates?, answer: Quote?) -> Bool {
+  quote = answer else return found is none
+  found is some(rates)
+    and rates.minimum_meal == quote.minimum_meal
+    and rates.steps.size == quote.cents.size
+    and every i, cents in quote.cents { rates.steps[i] == cents }
 }
