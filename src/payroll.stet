@@ -61,13 +61,26 @@ fn price(wrap_report: Report, book: RateBook) -> Payroll fails Mistakes | rate_b
   payroll
 }
 
-fn format_money(cents: Int) -> Text { "{cents / 100}.{(cents % 100).zero_pad(2)}" }
+fn format_money(cents: Int) -> Text {
+  proved require cents >= 0
+
+  claim result == money_text(cents)
+
+  "{cents / 100}.{(cents % 100).zero_pad(2)}"
+}
 
 fn format_payroll(payroll: Payroll) -> Text {
+  claim result == payroll_text(payroll)
+
   var text = ""
-  for pay in payroll.crew {
+  for done, pay in payroll.crew {
+    invariant text == payroll.crew[..done].flat_map(each => crew_line(each))
+
     text.add("CREW {pay.name}, {pay.classification}, {pay.earned.size}, {format_money(pay.total)}")
-    for penalty in pay.earned {
+    spec start = text
+    for listed, penalty in pay.earned {
+      invariant text == start + pay.earned[..listed].flat_map(each => penalty_text(each))
+
       text.add(", {report.format_time(penalty.at)} {format_money(penalty.cents)}")
     }
 
@@ -78,8 +91,13 @@ fn format_payroll(payroll: Payroll) -> Text {
 }
 
 fn format_mistakes(mistakes: [Mistake]) -> Text {
+  claim result == mistakes_text(mistakes)
+
   var text = ""
-  for mistake in mistakes {
+  for done, mistake in mistakes {
+    // The prover can find this by itself, but only after a long search.
+    invariant text == mistakes[..done].flat_map(each => error_line(each))
+
     text.add("ERROR line {mistake.line_number}: {mistake.message}\n")
   }
 
@@ -90,6 +108,13 @@ fn format_mistakes(mistakes: [Mistake]) -> Text {
 pub fn refusal(reason: Str) -> Text { "REFUSED {reason}\n" }
 
 pub fn answer(wrap_report: Report, book: RateBook) -> Text {
+  // The answer is the wording of what `price` made of this report.
+  claim before price(priced, _) { identical(priced, wrap_report) }
+  claim (any price(_, _) returned payroll { result == payroll_text(payroll) })
+    or (any price(_, _) failed Mistakes { all } { result == mistakes_text(all) })
+    or price failed rate_book.ModuleIsDown {}
+      and result == "REFUSED the pricing module keeps failing, so try again later\n"
+
   payroll = price(wrap_report, book) catch e {
     return match e {
       Mistakes(mistakes) => format_mistakes(mistakes.all)
@@ -141,4 +166,59 @@ spec fn are_mistakes_in(mistakes: [Mistake], lines: [Line]) -> Bool {
   }
 
   are_all_real and is_none_left_out
+}
+
+// An answer, as README.md lays it out.
+spec fn payroll_text(payroll: Payroll) -> [u8] {
+  payroll.crew.flat_map(pay => crew_line(pay)) + "TOTAL " + money_text(payroll.total) + "\n"
+}
+
+spec fn crew_line(pay: Pay) -> [u8] {
+  "CREW "
+    + pay.name
+    + ", "
+    + pay.classification
+    + ", "
+    + decimal(pay.earned.size)
+    + ", "
+    + money_text(pay.total)
+    + pay.earned.flat_map(penalty => penalty_text(penalty))
+    + "\n"
+}
+
+spec fn penalty_text(penalty: Penalty) -> [u8] {
+  ", " + report.time_text(penalty.at) + " " + money_text(penalty.cents)
+}
+
+spec fn mistakes_text(mistakes: [Mistake]) -> [u8] {
+  noun = if mistakes.size == 1 { "line has a mistake" } else { "lines have mistakes" }
+  mistakes.flat_map(mistake => error_line(mistake))
+    + "REFUSED "
+    + decimal_with_commas(mistakes.size)
+    + " "
+    + noun
+    + "\n"
+}
+
+spec fn error_line(mistake: Mistake) -> [u8] {
+  "ERROR line " + signed_decimal(mistake.line_number) + ": " + mistake.message + "\n"
+}
+
+spec fn money_text(cents: Int) -> [u8] {
+  signed_decimal(cents / 100) + "." + zero_padded(cents % 100, 2)
+}
+
+// Someone who reads an amount as dollars, a point and two digits of cents gets what was worked out.
+pub proof fn money_reads_back(cents: Int) {
+  require 0 <= cents <= Int.max_value()
+
+  spec text = money_text(cents)
+  spec point = text.size - 3
+  claim point > 0 and text[point] == '.'
+  claim text[..point].parse_digits(10) is some(dollars)
+    and text[point + 1..].parse_digits(10) is some(odd_cents)
+    and 100 * dollars + odd_cents == cents
+
+  number_reads_back(cents / 100, 0)
+  number_reads_back(cents % 100, 2)
 }

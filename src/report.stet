@@ -27,7 +27,11 @@ fn parse_time(text: Str) -> Minute? {
   Minute(hours * 60 + minutes)
 }
 
-pub fn format_time(time: Minute) -> Text { "{(time / 60).zero_pad(2)}:{(time % 60).zero_pad(2)}" }
+pub fn format_time(time: Minute) -> Text {
+  claim result == time_text(time)
+
+  "{(time / 60).zero_pad(2)}:{(time % 60).zero_pad(2)}"
+}
 
 fn shift_of(times: [Minute]) -> Shift {
   require times.size >= 2
@@ -75,4 +79,10 @@ pub fn Report.add_line(edit self, line: [u8]) {
 fn Report.read_entry(edit self, line: [u8]) -> Entry {
   member = parse_member(line) catch problem { return :bad(problem) }
   if @name_keys.add(unicode.name_key(member.name)) { :member(member) } else { :bad(:repeated_name) }
+}
+
+// The rest of this file is the format as README.md and NOTES.md give it, for the claims to use.
+
+pub spec fn time_text(time: Minute) -> [u8] {
+  zero_padded(time / 60, 2) + ":" + zero_padded(time % 60, 2)
 }
