@@ -19,6 +19,9 @@ pub table Problem | message: Str {
 // Hours go on past 23, as a film set counts them. Guessing that a smaller time meant the next day
 // would turn a typo into a day's worth of penalties.
 fn parse_time(text: Str) -> Minute? {
+  claim (result is not none) == is_time(text)
+  claim if result is some(time) { time == minutes_in(text) }
+
   (hours_text, some(minutes_text)) = text.cut(':') else return none
   if hours_text.size > 2 or minutes_text.size != 2 { return none }
   hours = try hours_text.parse_digits(10)
@@ -36,6 +39,9 @@ pub fn format_time(time: Minute) -> Text {
 fn shift_of(times: [Minute]) -> Shift {
   require times.size >= 2
 
+  claim if succeeds { has_times(result, times) }
+  claim succeeds == (times.size % 2 == 0 and times.is_sorted())
+
   if times.size % 2 != 0 { fail Problem.unpaired_meal }
   if not times.is_sorted() { fail Problem.out_of_order }
   meals =
@@ -44,15 +50,30 @@ fn shift_of(times: [Minute]) -> Shift {
 }
 
 fn parse_member(line: [u8]) -> CrewMember {
+  claim succeeds == is_crew_line(line)
+  claim if succeeds { is_read_from(result, line) }
+
   text = line.utf8() else fail Problem.not_text
   fields = text.split(',').map(field => unicode.trim(field))
+  prove fields == fields_in(text)
 
   // The answer repeats the name, which mustn't be able to hide or forge a part of it.
   if fields.any(field => field.chars.any(c => c.is_unsafe_to_print())) { fail Problem.not_text }
   if fields.size < 4 or fields[0].is_empty() or fields[1].is_empty() { fail Problem.too_few_fields }
 
   var times = List<Minute>()
-  for field in fields[2..] { times.push(parse_time(field) else fail Problem.bad_time) }
+  for done, field in fields[2..] {
+    invariant times.size == done
+    invariant every i in 2..done + 2 {
+      is_time(fields[i]) and times[i - 2] == minutes_in(fields[i])
+    }
+
+    times.push(parse_time(field) else fail Problem.bad_time)
+  }
+
+  prove times == fields[2..].map(field => minutes_in(field))
+  prove times.is_sorted()
+    == every i in 3..fields.size { minutes_in(fields[i - 1]) <= minutes_in(fields[i]) }
   CrewMember { name: fields[0], classification: fields[1], shift: shift_of(times) }
 }
 
@@ -85,4 +106,59 @@ fn Report.read_entry(edit self, line: [u8]) -> Entry {
 
 pub spec fn time_text(time: Minute) -> [u8] {
   zero_padded(time / 60, 2) + ":" + zero_padded(time % 60, 2)
+}
+
+// H:MM or HH:MM.
+spec fn is_time(text: [u8]) -> Bool {
+  4 <= text.size <= 5 and text[text.size - 2] <= '5' and every i, c in text {
+    if i == text.size - 3 { c == ':' } else { '0' <= c <= '9' }
+  }
+}
+
+spec fn minutes_in(time: [u8]) -> Int {
+  if time.size < 3 { return 0 }
+  60 * value_of_digits(time[..time.size - 3], 10) + value_of_digits(time[time.size - 2..], 10)
+}
+
+// The times are the call, then each meal's start and end, and then the wrap.
+spec fn has_times(shift: Shift, times: [Int]) -> Bool {
+  times.size == 2 * shift.meals.size + 2
+    and shift.call == times[0]
+    and shift.wrap == times[times.size - 1]
+    and every i, meal in shift.meals {
+      meal.start == times[2 * i + 1] and meal.end == times[2 * i + 2]
+    }
+}
+
+spec fn fields_in(text: Str) -> [Str] { text.split(',').list().map(field => unicode.trim(field)) }
+
+spec fn is_crew_line(line: [u8]) -> Bool {
+  text = line.utf8() else return false
+  fields = fields_in(text)
+  fields.size >= 4
+    and fields.size % 2 == 0
+    and fields[0] != ""
+    and fields[1] != ""
+    and (every field in fields {
+      every c in field.chars { not c.is_unsafe_to_print() }
+    })
+    and (every i in 2..fields.size { is_time(fields[i]) })
+    and every i in 3..fields.size { minutes_in(fields[i - 1]) <= minutes_in(fields[i]) }
+}
+
+spec fn is_read_from(member: CrewMember, line: [u8]) -> Bool {
+  text = line.utf8() else return false
+  fields = fields_in(text)
+  fields.size >= 4
+    and member.name == fields[0]
+    and member.classification == fields[1]
+    and has_times(member.shift, fields[2..].map(field => minutes_in(field)))
+}
+
+// A time in an answer means what it would in a report.
+pub proof fn time_reads_back(time: Minute) {
+  claim is_time(time_text(time)) and minutes_in(time_text(time)) == time
+
+  number_reads_back(time / 60, 2)
+  number_reads_back(time % 60, 2)
 }
