@@ -87,19 +87,42 @@ pub type Report {
   pub readonly line_count: Int = 0,  // This includes blank lines.
   name_keys: Set<Text> = Set(),
 }
+  // Nobody is on a report twice.
+  claim every later, line in @lines {
+    if line.entry is :member(member) {
+      not has_name(@lines[..later], unicode.name_key(member.name))
+    }
+  }
 
-pub fn Report.new() -> Report { Report {} }
+  claim every key: Text { @name_keys.has(key) == has_name(@lines, key) }
+
+pub fn Report.new() -> Report {
+  claim result.lines.is_empty() and result.line_count == 0
+
+  Report {}
+}
 
 pub fn Report.add_line(edit self, line: [u8]) {
+  spec earlier = old @lines
+  claim @line_count == old @line_count + 1
+  claim if line.trim().is_empty() {
+    @lines == earlier
+  } else {
+    @lines.last() is some(added)
+      and @lines == earlier + [added]
+      and added.number == @line_count
+      and is_entry_for(added.entry, line, earlier)
+  }
+
   @line_count += 1
   if line.trim().is_empty() { return }
-  entry = @read_entry(line)
+  entry = read_entry(line, edit @name_keys)
   @lines.push(Line { number: @line_count, entry })
 }
 
-fn Report.read_entry(edit self, line: [u8]) -> Entry {
+fn read_entry(line: [u8], edit name_keys: Set<Text>) -> Entry {
   member = parse_member(line) catch problem { return :bad(problem) }
-  if @name_keys.add(unicode.name_key(member.name)) { :member(member) } else { :bad(:repeated_name) }
+  if name_keys.add(unicode.name_key(member.name)) { :member(member) } else { :bad(:repeated_name) }
 }
 
 // The rest of this file is the format as README.md and NOTES.md give it, for the claims to use.
@@ -153,6 +176,19 @@ spec fn is_read_from(member: CrewMember, line: [u8]) -> Bool {
     and member.name == fields[0]
     and member.classification == fields[1]
     and has_times(member.shift, fields[2..].map(field => minutes_in(field)))
+}
+
+spec fn has_name(lines: [Line], key: Str) -> Bool {
+  any line in lines {
+    line.entry is :member(member) and unicode.name_key(member.name) == key
+  }
+}
+
+// A well-formed line is refused only if one of the earlier lines has the same name.
+spec fn is_entry_for(entry: Entry, line: [u8], earlier: [Line]) -> Bool {
+  if entry is :member(member) { return is_crew_line(line) and is_read_from(member, line) }
+  not is_crew_line(line)
+    or line.utf8() is some(text) and has_name(earlier, unicode.name_key(fields_in(text)[0]))
 }
 
 // A time in an answer means what it would in a report.
