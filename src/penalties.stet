@@ -60,6 +60,8 @@ pub fn for_shift(shift: Shift, rates: Rates) -> List<Penalty> {
     if result[i].at < result[i - 1].at + 360 { result[i - 1].cents <= result[i].cents }
   }
 
+  claim never panics  // A panic would end the server, for every coordinator.
+
   proof meals_are_apart(shift, shift.meals.size)
   var earned = List<Penalty>(), since = shift.call
   for done, meal in shift.meals {

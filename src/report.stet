@@ -52,6 +52,7 @@ fn shift_of(times: [Minute]) -> Shift {
 fn parse_member(line: [u8]) -> CrewMember {
   claim succeeds == is_crew_line(line)
   claim if succeeds { is_read_from(result, line) }
+  claim never panics  // A panic would end the server, for every coordinator.
 
   text = line.utf8() else fail Problem.not_text
   fields = text.split(',').map(field => unicode.trim(field))
