@@ -1,6 +1,8 @@
 // These tests run the real main and the real C module, on a simulated network and clock.
 import tasks
-import server/scenarios { CommandResult, close, run_command, wait, write_bytes }
+import server/scenarios {
+  CommandResult, close, program_is_running, run_command, send_sigterm, wait, write_bytes,
+}
 
 const rates = "minimum_meal 30\nclass grip: 750 1000 1250\n"
 
@@ -70,6 +72,71 @@ test "a connection is closed after ten silent minutes" with scenarios {
     expect not write_bytes("a", "", 1s).is_closed()
     wait(1m)
     expect write_bytes("a", "", 1s).is_closed()
+  })
+}
+
+// Its answer is about 240 KB, which is more than a connection holds.
+fn long_report() -> Text {
+  List.filled_by(100, i => "Crew {i}, grip, 00:00, 99:59\n").join("") + "END\n"
+}
+
+fn send_without_reading(connection: Str, text: Str) {
+  expect write_bytes(connection, text, 0s).bytes().is_empty()
+}
+
+test "a connection is closed after a minute of not reading its answer" with scenarios {
+  with_server(() => {
+    reports = each(1, 3)  // With several, the server has stopped reading too.
+    whole = send("prompt", long_report()).repeat(reports)
+    for connection in ["slow", "stalled"] {
+      send_without_reading(connection, long_report().repeat(reports))
+    }
+
+    wait(58s)
+    slow = write_bytes("slow", "", 1s)
+    expect slow.bytes() == whole and not slow.is_closed()
+
+    wait(3s)
+    stalled = write_bytes("stalled", "", 1s)
+    expect stalled.is_closed()
+    expect whole.bytes.starts_with(stalled.bytes()) and not stalled.bytes().contains("TOTAL")
+    for connection in ["prompt", "slow"] {
+      expect send(connection, report_for("Ana")) == answer_for("Ana")
+    }
+  })
+}
+
+test "a coordinator who hangs up without reading disturbs nobody" with scenarios {
+  with_server(() => {
+    expect send("b", "Bo, grip, ") == ""
+    send_without_reading("a", long_report().repeat(3))
+    wait(each(0s, 1s))
+    close("a")
+    expect send("b", "07:00, 13:30\nEND\n") == answer_for("Bo")
+    expect send("a", report_for("Ana")) == answer_for("Ana")
+  })
+}
+
+test "128 coordinators are served at once, and the next waits for a place" with scenarios {
+  with_server(() => {
+    for i in 0..128 {
+      expect send("office-{i}", report_for("Ana")) == answer_for("Ana")
+    }
+
+    expect send("late", report_for("Bo")) == ""
+    close("office-7")
+    expect send("late", "") == answer_for("Bo")
+  })
+}
+
+test "a signal stops the server at once, even with an answer unread" with scenarios {
+  with_server(() => {
+    send_without_reading("a", long_report())
+    wait(1s)
+    expect program_is_running()
+    signaled_at = Clock.monotonic()
+    send_sigterm()  // This waits for it to exit.
+    expect Clock.monotonic() - signaled_at < 1s and not program_is_running()
   })
 }
 
