@@ -53,6 +53,31 @@ test "any steps are quoted as written, or refused if they go down" (first: u16, 
   }
 }
 
+// Some begin or end as others do, which a careless lookup would confuse.
+const class_names: List<Text> = ["grip", "grip 2", "key grip", "Grip", "g", "class", "opérateur"]
+
+type Minimum = Int where 1 <= it <= 1440
+
+test "any book's classifications each get their own steps, and its minimum meal" (
+  minimum_meal: Minimum,
+  minimum_at: u8,
+  classes: List<(u8, Cents, List<Cents>)>,
+) {
+  var written = Map<Text, List<Int>>()
+  for (choice, first, rest) in classes {
+    name = class_names[Int(choice) % class_names.size]
+    written[name] = ([first] + rest).map(step => Int(step)).sorted()
+  }
+
+  if written.is_empty() { return }
+  var lines = written.map((name, cents) => "class {name}: {cents.map(step => "{step}").join(" ")}")
+  lines.insert(Int(minimum_at) % (lines.size + 1), "minimum_meal {minimum_meal}")
+  book = RateBook.load(lines.join("\n"))
+  for name in class_names {
+    expect book.quote(name) == written.get(name).map(cents => Quote { minimum_meal, cents })
+  }
+}
+
 test "a damaged book never crashes the module" (
   at: u8,
   removed: u8,
@@ -85,6 +110,7 @@ test "a quote that breaks the rules is never used, and the module is asked again
       Quote { minimum_meal: 30, cents: [5, 7, 6] },
       Quote { minimum_meal: 30, cents: [100_000_001] },
       Quote { minimum_meal: 0, cents: [5] },
+      Quote { minimum_meal: 1441, cents: [5] },
     )
   )
   expect rates_for(book, "grip") == grip
