@@ -1,10 +1,11 @@
 // These tests run the real main and the real C module, on a simulated network and clock.
+import decimal
 import tasks
 import server/scenarios {
   CommandResult, close, program_is_running, run_command, send_sigterm, wait, write_bytes,
 }
 
-const rates = "minimum_meal 30\nclass grip: 750 1000 1250\n"
+const rates = "minimum_meal 30\nclass grip: 750 1000 1250\nclass extra: 5\n"
 
 fn with_server(scene: fn()) {
   scenarios.run(
@@ -42,6 +43,87 @@ test "coordinators who send at once each get their own answer" with scenarios {
     }))
 
     expect answers == List.filled_by(4, i => answer_for("Crew {i}"))
+  })
+}
+
+// What may follow the name on a line. The answer is the rest of a CREW line, or an error's message.
+table Work | line: Str                     | answer: Str                                  | cents: Int? {
+  fed      | "grip,7:00,12:00,12:30,18:00" | "grip, 0, 0.00"                              | 0
+  snacked  | "grip,7:00,12:00,12:29,13:00" | "grip, 1, 7.50, 13:00 7.50"                  | 750
+  extra    | "extra,18:00,24:00"           | "extra, 1, 0.05, 24:00 0.05"                 | 5
+  chef     | "chef,7:00,9:00"              | `the rate book has no classification "chef"` | none
+}
+
+type Name = ana | bo | cy
+type Office = east | west | north
+
+// The answer to a report, straight from README.md and NOTES.md. A blank line is none.
+fn plain_answer(lines: [(Name, Work)?]) -> Text {
+  var crew = "", errors = List<Text>(), total = 0, seen = List<Name>()
+  for i, line in lines {
+    (name, work) = line else continue
+    if seen.has(name) {
+      errors.push("ERROR line {i + 1}: this name is already on the report\n")
+    } else if work.cents is some(cents) {
+      crew.add("CREW {name.name}, {work.answer}\n")
+      total += cents
+    } else {
+      errors.push("ERROR line {i + 1}: {work.answer}\n")
+    }
+
+    seen.push(name)
+  }
+
+  match errors.size {
+    0 => "{crew}TOTAL {decimal.text(total, 2)}\n"
+    1 => "{errors[0]}REFUSED 1 line has a mistake\n"
+    else => "{errors.join("")}REFUSED {errors.size} lines have mistakes\n"
+  }
+}
+
+// A coordinator types lines, and sends them in pieces of any size.
+type Step = type_line((Name, Work)?) | type_end | send_bytes(u8) | hang_up
+type Steps = List<(Office, Step)> where it.size <= 60
+
+data Desk {
+  draft: List<(Name, Work)?> = [],
+  unsent: Text = "",
+  expected: Text = "",
+  received: Text = "",
+}
+
+fn Desk.send_bytes(edit self, office: Office, count: Int) {
+  @received.add(send(office.name, @unsent[..count]))
+  @unsent = @unsent[count..]
+}
+
+test "however coordinators take turns, each gets just their own answers" (steps: Steps)
+    with scenarios {
+  with_server(() => {
+    var desks = List.filled(Office.all.size, Desk {})
+    endings = Office.all.flat_map(office => [(office, Step.type_end), (office, Step.hang_up)])
+    for (office, step) in steps + endings {
+      edit desk = desks[Int(office)]
+      match step {
+        :type_line(line) => {
+          desk.draft.push(line)
+          desk.unsent.add(
+            if line is some((name, work)) { "{name.name},{work.line}\n" } else { "\n" }
+          )
+        }
+        :type_end => {
+          desk.expected.add(plain_answer(replace(edit desk.draft, [])))
+          desk.unsent.add("END\n")
+        }
+        :send_bytes(count) => desk.send_bytes(office, min(Int(count), desk.unsent.size))
+        :hang_up => {
+          desk.send_bytes(office, desk.unsent.size)
+          expect desk.received == desk.expected
+          close(office.name)
+          desk = Desk {}
+        }
+      }
+    }
   })
 }
 
