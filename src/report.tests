@@ -48,6 +48,21 @@ test "blank lines are counted and skipped, and a name can't come twice" {
   expect report.lines[1].entry == :bad(:repeated_name)
 }
 
+// The claims compare names by the same library call as the code, so they can't check that call.
+test "a name is the same whatever its case, padding or way of typing an accent" {
+  (second, is_repeat) = each(
+    ("ZOË", true),
+    ("Zoe\u{308}", true),
+    ("\u{a0}Zoë\u{3000}", true),
+    ("Zoe", false),
+    ("Zoë 2", false),
+  )
+
+  var report = Report.new()
+  for name in ["Zoë", second] { report.add_line("{name},grip,7:00,9:00") }
+  expect (report.lines[1].entry == :bad(:repeated_name)) == is_repeat
+}
+
 test "any times make a shift just when they pair up and are in order" (times: List<Minute>) {
   for written in [times, times.sorted()] {
     line = "Ana,grip,{written.map(time => format_time(time)).join(",")}"
