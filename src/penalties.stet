@@ -62,6 +62,7 @@ pub fn for_shift(shift: Shift, rates: Rates) -> List<Penalty> {
 
   claim never panics  // A panic would end the server, for every coordinator.
 
+  // Shift only orders neighboring meals, and the loop relies on the order of any two.
   proof meals_are_apart(shift, shift.meals.size)
   var earned = List<Penalty>(), since = shift.call
   for done, meal in shift.meals {

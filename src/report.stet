@@ -72,9 +72,6 @@ fn parse_member(line: [u8]) -> CrewMember {
     times.push(parse_time(field) else fail Problem.bad_time)
   }
 
-  prove times == fields[2..].map(field => minutes_in(field))
-  prove times.is_sorted()
-    == every i in 3..fields.size { minutes_in(fields[i - 1]) <= minutes_in(fields[i]) }
   CrewMember { name: fields[0], classification: fields[1], shift: shift_of(times) }
 }
 
@@ -195,7 +192,4 @@ spec fn is_entry_for(entry: Entry, line: [u8], earlier: [Line]) -> Bool {
 // A time in an answer means what it would in a report.
 pub proof fn time_reads_back(time: Minute) {
   claim is_time(time_text(time)) and minutes_in(time_text(time)) == time
-
-  number_reads_back(time / 60, 2)
-  number_reads_back(time % 60, 2)
 }
