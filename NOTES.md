@@ -18,11 +18,11 @@
 ## Other rules that a user would notice
 - Each break is judged by itself, so two short ones back to back aren't a meal. The clock runs on through them.
 - A line's times are H:MM or HH:MM, up to 99:59, and never go backwards. They're wall-clock times with no zone, so on a night when the clocks change, write them all as if the clocks hadn't.
-- A name may appear once in a report, whatever its case, so that nobody is paid twice. Namesakes need something to tell them apart. A name can't have a comma or a control character.
+- A name may appear once in a report, whatever its case or however its accents were typed, so that nobody is paid twice. Namesakes need something to tell them apart. A name can't have a comma or a control character.
 - A classification has to be spelled exactly as in the rate book.
 - Blank lines are skipped, but count in line numbers, which start again with each report.
-- A report whose connection ends before `END`, one of more than 5,000 lines, and one with a line of more than 1,024 bytes are refused, and the connection is closed.
+- A report whose connection ends before `END`, one of more than 5,000 lines, and one with a line of more than 1,024 bytes, counting its line ending, are refused, and the connection is closed.
 - If the C module fails ten times in a row on one person, the report is refused with "try again later", and the server carries on.
-- 128 coordinators are served at once, and more wait their turn. A connection is closed after ten silent minutes, or after a minute of not reading its answer.
+- 128 coordinators are served at once, and more wait their turn. A connection is closed after ten silent minutes, or after a minute of not reading its answer. An answer that's small enough for the network to hold counts as read.
 - A rate book that's missing or invalid stops the server from starting, with exit code 2.
 - The server saves nothing, and a signal stops it at once. An answer is whole only once its `TOTAL` or `REFUSED` line has ended. Otherwise send the report again.

@@ -36,14 +36,21 @@ Amounts are in cents, up to 100000000, and may not go down. The last one prices 
     class grip: 750 1000 1250
 
 ## How sure you can be
-**Proved,** for any shift once it has been read, and any rates that pass the check below:
-- A person's total is exactly the sum of the amounts for the periods reached, where the first falls at exactly six hours and one more with each half hour started.
-- The amounts never go down from one half hour to the next.
-- A break shorter than the minimum changes nobody's total.
-- Moving a wrap later never lowers a total.
-- No penalty falls after wrap, in the first six hours, or after a real meal has begun and less than six hours after its end. No two are less than half an hour apart.
-- A priced report has as many people as it had crew lines, and the day's total is the sum of theirs.
+**Proved,** from a report's lines to the text of its answer, for any rates that pass the check below:
+- *Reading.* A line is accepted just when it's well formed, its times are in order and its name isn't already on the report. The name, classification, call, meals and wrap are then the ones written. Every line that isn't blank is kept, under its own number.
+- *Penalties.* A person gets exactly the penalties that the rule gives, each with its time and amount: the first at exactly six hours, and one more with each half hour started. Their total is the sum of those, and the day's total is the sum of everyone's.
+- *Harm.* Whenever someone has worked six hours without a real meal, a penalty has fallen in the last half hour. None falls after wrap, in the first six hours, or after a real meal has begun and less than six hours after its end. No two are less than half an hour apart, and the amounts never go down from one half hour to the next.
+- *Changes to a shift.* A break shorter than the minimum changes no penalty. Moving a wrap later keeps every penalty, and never lowers the total.
+- *Pricing.* A priced report has one person for each line, in order, priced from that line by what the C module quoted for their classification. Unless asking the module fails, a report is priced just when it has no mistake, and a refusal lists every line that has one, and no other.
+- *Wording.* The answer is laid out as above, with the names, counts, times and amounts that were worked out. Each time and amount reads back as the same number.
+- Taking a line apart, and working out a shift's penalties, never panic. The other proofs are about calls that finish, and don't rule out a panic elsewhere.
 
-**Checked on every call:** the C module's amounts are cents that are in range, never negative and never going down. An answer that fails this isn't used.
+**Checked on every call:** the C module's minimum meal is in range, and its amounts are cents that are in range, never negative and never going down. A quote that fails this isn't used.
 
-**Only tested:** that the C module reads the rate book correctly, that each person is priced by their own classification, reading reports, wording answers, and keeping coordinators apart. So is recovery from a crash, for which test/crashes.py kills the real module under load.
+**Only tested,** since the proofs stop at the C module and at the connection:
+- That the C module reads the rate book correctly, on generated books.
+- Recovery from a crash, and giving up only after ten failures. test/crashes.py kills the real module when it's idle, in the middle of a question and under load. It checks every step of three classifications, and the minimum meal.
+- Cutting a connection's bytes into lines and reports, and sending each answer to its own coordinator. That's compared with a plain model, as several take turns.
+- The limits on sizes, connections and time.
+- Which reason an `ERROR` line gives, and that it's listed once and in order.
+- Which spellings count as the same name, and which characters as padding or as unsafe to print. The proofs take those from the same library as the code.
