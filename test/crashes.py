@@ -1,14 +1,12 @@
 #!/usr/bin/env python3
 """Crashes the C module's real process, and checks that no answer changes."""
 import os
-import resource
 import signal
-import subprocess
 import threading
 import time
 from concurrent.futures import ThreadPoolExecutor
 
-from harness import connect, exchange, server
+from harness import connect, crash_module, exchange, module_processes, server
 
 RATES = """\
 minimum_meal 45
@@ -41,33 +39,9 @@ REFUSED 1 line has a mistake
 """
 
 
-def module_processes(process):
-    """The server's child only starts the module, which runs as that child's child."""
-    listing = subprocess.check_output(["ps", "-A", "-o", "pid=,ppid=,stat="], text=True)
-    rows = [line.split() for line in listing.splitlines()]
-    parents = {int(pid): int(parent) for pid, parent, state in rows if state[0] != "Z"}
-    return [pid for pid, parent in parents.items() if parents.get(parent) == process.pid]
-
-
-def wait_until(condition):
-    deadline = time.monotonic() + 20
-    while not condition():
-        assert time.monotonic() < deadline, "gave up waiting"
-        time.sleep(0.01)
-
-
-def crash_module(process):
-    wait_until(lambda: module_processes(process))
-    [pid] = module_processes(process)
-    os.kill(pid, signal.SIGSEGV)
-    wait_until(lambda: pid not in module_processes(process))
-
-
 def check_answers(process, count=1):
     assert exchange(connect(process), REPORTS * count) == ANSWERS * count
 
-
-resource.setrlimit(resource.RLIMIT_CORE, (0, 0))  # Leave no core files.
 
 with server(RATES) as process:
     check_answers(process)

@@ -1,9 +1,14 @@
-"""Starts the built server for the scripts in this folder, and talks to it."""
+"""Starts the built server for the scripts in this folder, talks to it and crashes its module."""
 import contextlib
 import os
+import resource
+import signal
 import socket
 import subprocess
 import threading
+import time
+
+resource.setrlimit(resource.RLIMIT_CORE, (0, 0))  # A crashed module leaves no core file.
 
 
 @contextlib.contextmanager
@@ -39,3 +44,25 @@ def exchange(connection, text):
         received = answers.read().decode()
         sender.join()
         return received
+
+
+def module_processes(process):
+    """The server's child only starts the module, which runs as that child's child."""
+    listing = subprocess.check_output(["ps", "-A", "-o", "pid=,ppid=,stat="], text=True)
+    rows = [line.split() for line in listing.splitlines()]
+    parents = {int(pid): int(parent) for pid, parent, state in rows if state[0] != "Z"}
+    return [pid for pid, parent in parents.items() if parents.get(parent) == process.pid]
+
+
+def wait_until(condition):
+    deadline = time.monotonic() + 20
+    while not condition():
+        assert time.monotonic() < deadline, "gave up waiting"
+        time.sleep(0.01)
+
+
+def crash_module(process):
+    wait_until(lambda: module_processes(process))
+    [pid] = module_processes(process)
+    os.kill(pid, signal.SIGSEGV)
+    wait_until(lambda: pid not in module_processes(process))
