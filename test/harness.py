@@ -10,6 +10,10 @@ import time
 
 resource.setrlimit(resource.RLIMIT_CORE, (0, 0))  # A crashed module leaves no core file.
 
+# A book so long that a script can catch the module while it's loading.
+SLOW_RATES = "minimum_meal 30\nclass grip: 750\n"
+SLOW_RATES += "".join(f"class c{n}: {n}\n" for n in range(20000))
+
 
 @contextlib.contextmanager
 def server(rates):
@@ -61,8 +65,13 @@ def wait_until(condition):
         time.sleep(0.01)
 
 
-def crash_module(process):
+def wait_for_module(process):
     wait_until(lambda: module_processes(process))
     [pid] = module_processes(process)
+    return pid
+
+
+def crash_module(process):
+    pid = wait_for_module(process)
     os.kill(pid, signal.SIGSEGV)
     wait_until(lambda: pid not in module_processes(process))
