@@ -175,8 +175,14 @@ test "a connection is closed after a minute of not reading its answer" with scen
     }
 
     wait(58s)
-    slow = write_bytes("slow", "", 1s)
-    expect slow.bytes() == whole and not slow.is_closed()
+    var received = List<u8>()
+    while received.size < whole.size {  // A read ends when the server pauses to price a report.
+      slow = write_bytes("slow", "", 1s)
+      expect not slow.bytes().is_empty() and not slow.is_closed()
+      received.extend(slow.bytes())
+    }
+
+    expect received == whole
 
     wait(3s)
     stalled = write_bytes("stalled", "", 1s)

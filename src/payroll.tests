@@ -39,9 +39,9 @@ test "a report with mistakes is refused whole, and each is listed" {
 test "a module that fails for a while changes nothing, and one that's down prices nobody" {
   failures = each(1, 9, 10)
   sim.allow_panics(failures)
-  RateBooks.quote.answer_next(Quote { minimum_meal: 30, cents: [750, 1000, 1250] })
+  RateBooks.quote.answer_next(:ok(Quote { minimum_meal: 30, cents: [750, 1000, 1250] }))
   for _ in 0..failures {
-    RateBooks.quote.answer_next(Quote { minimum_meal: 30, cents: [-1] })
+    RateBooks.quote.answer_next(:ok(Quote { minimum_meal: 30, cents: [-1] }))
   }
 
   down = "REFUSED the pricing module keeps failing, so try again later\n"

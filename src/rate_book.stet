@@ -16,9 +16,10 @@ pub data Quote { minimum_meal: Int, cents: List<Int> }
 pub port RateBooks {
   RateBook.load(file_contents: [u8]) -> RateBook fails glue.LibraryError
 
-  RateBook.quote(self, classification: Str) readonly -> Quote?
-    guarded claim if result is some(quote) { 1 <= quote.minimum_meal <= 24 * 60 }
-    guarded claim if result is some(quote) {
+  // The time includes any reload, and every coordinator waits meanwhile.
+  RateBook.quote(self, classification: Str) readonly within 10s -> Quote?
+    guarded claim if result is :ok(some(quote)) { 1 <= quote.minimum_meal <= 24 * 60 }
+    guarded claim if result is :ok(some(quote)) {
       quote.cents.size > 0
         and every cents in quote.cents { 0 <= cents <= penalties.max_cents }
         and every i in 1..quote.cents.size { quote.cents[i - 1] <= quote.cents[i] }
@@ -39,7 +40,7 @@ pub fn rates_for(book: RateBook, classification: Str) -> Rates? {
 
   // The rates are the module's answer, unchanged.
   claim if succeeds {
-    any RateBooks.quote(_, _) returned answer { is_quoted(result, answer) }
+    any RateBooks.quote(_, _) returned :ok(answer) { is_quoted(result, answer) }
   }
 
   for _ in 0..max_attempts {
@@ -49,10 +50,22 @@ pub fn rates_for(book: RateBook, classification: Str) -> Rates? {
       continue
     }
 
-    quote = try answer
+    match answer {
+      :ok(found) => {
+        quote = try found
 
-    // allow(slow-guard): a ladder has a handful of steps, and the guarded claims have passed them.
-    return Rates { minimum_meal: quote.minimum_meal, steps: quote.cents.map(cents => Cents(cents)) }
+        // allow(slow-guard): a ladder has few steps, and the guarded claims have passed them.
+        return Rates {
+          minimum_meal: quote.minimum_meal,
+          steps: quote.cents.map(cents => Cents(cents)),
+        }
+      }
+      :malformed => Log.line("the C module's reply wasn't a quote")
+      :timed_out | :canceled => {
+        Log.line("the C module didn't answer in time")
+        break  // Asking again would only keep everyone waiting longer.
+      }
+    }
   }
 
   fail ModuleIsDown {}

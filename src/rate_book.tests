@@ -11,14 +11,14 @@ const two_classes = """
 
 test "each classification has its own steps" {
   book = RateBook.load(two_classes)
-  expect book.quote("grip") == Quote { minimum_meal: 30, cents: [750, 1000, 1250] }
-  expect book.quote("camera operator") == Quote { minimum_meal: 30, cents: [850, 850] }
-  expect book.quote(each("", "gri", "grips", "Grip", "grip\0", "%s%n")) is none
+  expect book.quote("grip") == :ok(Quote { minimum_meal: 30, cents: [750, 1000, 1250] })
+  expect book.quote("camera operator") == :ok(Quote { minimum_meal: 30, cents: [850, 850] })
+  expect book.quote(each("", "gri", "grips", "Grip", "grip\0", "%s%n")) == :ok(none)
 }
 
 test "a book may come from Windows, with tabs and the extreme amounts" {
   book = RateBook.load("\u{feff}class\tgrip :0\t100000000\r\n minimum_meal 1440 \r\n")
-  expect book.quote("grip") == Quote { minimum_meal: 1440, cents: [0, 100_000_000] }
+  expect book.quote("grip") == :ok(Quote { minimum_meal: 1440, cents: [0, 100_000_000] })
 }
 
 fn refusal_of(contents: Str) -> Text {
@@ -47,7 +47,7 @@ test "any steps are quoted as written, or refused if they go down" (first: u16, 
   cents = [Int(first)] + rest.map(step => Int(step))
   contents = "minimum_meal 45\nclass a:{cents.map(step => "{step}").join(" ")}"
   if cents.is_sorted() {
-    expect RateBook.load(contents).quote("a") == Quote { minimum_meal: 45, cents }
+    expect RateBook.load(contents).quote("a") == :ok(Quote { minimum_meal: 45, cents })
   } else {
     expect refusal_of(contents) == "line 2: a step is less than the one before it"
   }
@@ -74,7 +74,7 @@ test "any book's classifications each get their own steps, and its minimum meal"
   lines.insert(Int(minimum_at) % (lines.size + 1), "minimum_meal {minimum_meal}")
   book = RateBook.load(lines.join("\n"))
   for name in class_names {
-    expect book.quote(name) == written.get(name).map(cents => Quote { minimum_meal, cents })
+    expect book.quote(name) == :ok(written.get(name).map(cents => Quote { minimum_meal, cents }))
   }
 }
 
@@ -104,15 +104,23 @@ test "a quote that breaks the rules is never used, and the module is asked again
   book = open(two_classes)
   sim.allow_panics(1)
   RateBooks.quote.answer_next(
-    each(
-      Quote { minimum_meal: 30, cents: [] },
-      Quote { minimum_meal: 30, cents: [-1, 5] },
-      Quote { minimum_meal: 30, cents: [5, 7, 6] },
-      Quote { minimum_meal: 30, cents: [100_000_001] },
-      Quote { minimum_meal: 0, cents: [5] },
-      Quote { minimum_meal: 1441, cents: [5] },
+    :ok(
+      each(
+        Quote { minimum_meal: 30, cents: [] },
+        Quote { minimum_meal: 30, cents: [-1, 5] },
+        Quote { minimum_meal: 30, cents: [5, 7, 6] },
+        Quote { minimum_meal: 30, cents: [100_000_001] },
+        Quote { minimum_meal: 0, cents: [5] },
+        Quote { minimum_meal: 1441, cents: [5] },
+      )
     )
   )
+  expect rates_for(book, "grip") == grip
+}
+
+test "the module is asked again after a reply that doesn't fit its type" {
+  book = open(two_classes)
+  RateBooks.quote.answer_next(:malformed)
   expect rates_for(book, "grip") == grip
 }
 
@@ -120,9 +128,17 @@ test "a module that keeps failing is given up on, until the next question" {
   book = open(two_classes)
   sim.allow_panics(10)
   for _ in 0..10 {
-    RateBooks.quote.answer_next(Quote { minimum_meal: 30, cents: [2, 1] })
+    RateBooks.quote.answer_next(:ok(Quote { minimum_meal: 30, cents: [2, 1] }))
   }
 
   expect rates_for(book, "grip") fails ModuleIsDown {}
+  expect rates_for(book, "grip") == grip
+}
+
+test "a module that doesn't answer in time isn't asked again, until the next question" {
+  book = open(two_classes)
+  RateBooks.quote.answer_next(each(:timed_out, :canceled))
+  expect rates_for(book, "grip") fails ModuleIsDown {}
+  expect RateBooks.quote.calls.size == 1
   expect rates_for(book, "grip") == grip
 }
