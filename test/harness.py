@@ -16,12 +16,12 @@ SLOW_RATES += "".join(f"class c{n}: {n}\n" for n in range(20000))
 
 
 @contextlib.contextmanager
-def server(rates):
+def server(rates, log=None):
     """Yields the server's process, with its `port`. Its rate book is rates.txt."""
     with open("rates.txt", "w") as file:
         file.write(rates)
     command = [os.environ["PROGRAM"], "rates.txt", "--listen", "127.0.0.1:0"]
-    process = subprocess.Popen(command, stdout=subprocess.PIPE, text=True)
+    process = subprocess.Popen(command, stdout=subprocess.PIPE, stderr=log, text=True)
     try:
         process.port = int(process.stdout.readline().rsplit(":", 1)[1])
         yield process
