@@ -24,5 +24,6 @@
 - A report whose connection ends before `END`, one of more than 5,000 lines, and one with a line of more than 1,024 bytes, counting its line ending, are refused, and the connection is closed.
 - If the C module fails ten times in a row on one person, or leaves a question unanswered for ten seconds, the report is refused with "try again later", and the server carries on. Every coordinator waits meanwhile.
 - 128 coordinators are served at once, and more wait their turn. A connection is closed after ten silent minutes, or after a minute of not reading its answer. An answer that's small enough for the network to hold counts as read.
+- The C module's failures are logged to standard error. If nobody reads that, its lines are dropped, and no coordinator waits for it.
 - A rate book that's missing or invalid stops the server from starting, with exit code 2.
 - The server saves nothing, and a signal stops it at once. An answer is whole only once its `TOTAL` or `REFUSED` line has ended. Otherwise send the report again.

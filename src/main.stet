@@ -1,6 +1,7 @@
 import cli
 import io
 import net
+import serving
 import system
 import ./rate_book
 import ./server
@@ -23,6 +24,7 @@ fn main() -> u8 {
     return io.report(2, "meal-penalties: bad rate book: {system.unquoted_line(e.message)}")
   }
 
+  _serving = serving.begin()  // From here on, a log that isn't being read holds nobody up.
   listener = net.listen(options.listen.host, options.listen.port)
   port = net.LocalPort.of_conn(listener) else Int(options.listen.port)
   Console.line("listening on {options.listen.line_with_port(port)}")
