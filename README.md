@@ -3,7 +3,7 @@
 A server that prices the meal penalties in a film shoot's wrap report. A penalty falls six hours after call or the last real meal, and again each half hour until the crew member eats or wraps. The amounts come from an older C module (legacy/), which holds the union's rate book in a sandboxed process of its own. If that crashes, the server reloads it and asks again.
 
 ## Running it
-Building needs a C compiler. Keep tmp/main.foreign beside the program.
+Building needs a C compiler. Keep tmp/main.foreign beside the program. Allow it 256 open files, or a full server may have none left to reload the module with.
 
     stet build
     tmp/main examples/rates.txt --listen 127.0.0.1:7400
@@ -49,7 +49,8 @@ Amounts are in cents, up to 100000000, and may not go down. The last one prices 
 
 **Only tested,** since the proofs stop at the C module and at the connection:
 - That the C module reads the rate book correctly, on generated books.
-- Recovery from a crash, and giving up only after ten failures. test/crashes.py kills the real module when it's idle, in the middle of a question and under load. It checks every step of three classifications, and the minimum meal.
+- Recovery from a crash, and giving up only after ten failures. test/crashes.py kills the real module when it's idle, when a question is waiting for it and under load. It checks every step of three classifications, and the minimum meal. test/logs.py kills it as it reloads, with a log that nobody reads.
+- That a slow module changes no answer, and a frozen one gets a report refused after ten seconds (test/hangs.py).
 - Cutting a connection's bytes into lines and reports, and sending each answer to its own coordinator. That's compared with a plain model, as several take turns.
 - The limits on sizes, connections and time.
 - Which reason an `ERROR` line gives, and that it's listed once and in order.

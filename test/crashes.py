@@ -55,7 +55,8 @@ with server(RATES) as process:
     crash_module(process)
     assert exchange(connection, REPORTS[1000:]) == ANSWERS
 
-    # In the middle of a question, which the module can't answer while it's stopped.
+    # With a question waiting for it. The runtime sends that again by itself, so it's logs.py
+    # that's sure to reach the server's own retry.
     [pid] = module_processes(process)
     os.kill(pid, signal.SIGSTOP)
     with ThreadPoolExecutor(1) as pool:
